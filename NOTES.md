@@ -2,7 +2,8 @@
 
 ## Open questions
 - **Who are the two providers?** SPEC.md names neither, and gives no API. The program reads two
-  invented ones, Arrow and Beacon. A real provider needs its own module in place of one of theirs.
+  invented ones, Arrow and Beacon, which FEEDS.md describes. A real provider needs its own module
+  in place of one of theirs.
 - **Does the club keep its own table of player identifiers?** None was given, so a player is the
   same in both feeds if both team sheets give them the same side and shirt number.
 - **What is the time tolerance, and whose word wins a conflict?** Both are options. The defaults
