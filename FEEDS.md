@@ -27,3 +27,31 @@ An event is `{id, seq, period, minute, second, type_id, is_home, player_id?, x?,
 | 20 to 24 | shot wide, shot blocked, shot saved, goal, save |
 | 30 to 32 | yellow card, second yellow (a red card), red card |
 | 40 | substitution, with the player who leaves |
+
+## Beacon
+The key goes in `X-Api-Key`.
+
+| Path | Answer |
+|-|-|
+| `/games/ID` | `{date, pitch: {length, width}, homeAttacks, home, away}`, where a team is `{id, name, lineup: [{id, jersey, name}]}` |
+| `/games/ID/actions` | `{items, next}`. The next page is at `?cursor=NEXT`, and on the last page `next` is null |
+| `/games/ID/amendments` | The same, with items `{status: "revised", version, action}` or `{status: "retracted", version, id}` |
+
+An action is `{id, index, period, ms, name, result?, team, player?, at?}`.
+
+- Identifiers are text, and versions count from 1.
+- `ms` counts from the start of Beacon's video of that period.
+- `at` is `[x, y]`, in metres right of and above the centre spot. `homeAttacks` has `"left"` or
+  `"right"` for each period.
+- An own goal is credited to the team that gains by it.
+- The results `complete` and `won` are successes, and `incomplete` and `lost` are failures.
+
+| `name` | Meaning |
+|-|-|
+| `own_goal` | own goal |
+| any other, with the result `goal` | goal |
+| `shot`, `penalty` | shot, with the result `wide`, `blocked` or `saved` |
+| `pass`, `cross`, `goal_kick` | pass |
+| `challenge` | tackle |
+| `card` | card, with the result `yellow`, `second_yellow` or `red` |
+| `kickoff`, `throw_in`, `free_kick`, `corner`, `interception`, `clearance`, `foul`, `save`, `substitution` | as named |

@@ -3,7 +3,7 @@
 import json { Json }
 import time
 import web
-import ./corrections { Content, Flaw, Version }
+import ./corrections { Content, Flaw, Revision, Version }
 import ./events { Event, Half, Kind, Reading }
 import ./feed { Account, Fixture, PagingFault }
 import ./pitch { Spot }
@@ -35,7 +35,6 @@ type Correction = upsert(Upsert) | delete(Deletion)
 Correction is Json { tag = :member("action") }
 data Upsert { revision: Revision, event: Record }
 data Deletion { revision: Revision, id: Int }
-type Revision = Int where it >= 1
 
 pub fn download(api: web.Client, match_id: Str) -> Account {
   details = api.get_json<Match>("/matches/{match_id}")

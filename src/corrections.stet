@@ -8,7 +8,12 @@ pub table Flaw | description: Str {
   half         | "a period that isn't 1 to 5"
   time         | "an impossible time"
   position     | "an impossible position"
+  team         | "a team that isn't playing"
+  direction    | "a position in a period with no direction of play"
 }
+
+// The number of a correction.
+pub type Revision = Int where it >= 1
 
 // What a provider said about one event at one time. The first publication is revision 0.
 pub data Version { id: Text, revision: Int, content: Content }

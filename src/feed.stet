@@ -14,4 +14,5 @@ pub table PagingFault | description: LogLine {
   changed             | "the list changed during the download, so try again"
   miscounted          | "the pages don't add up to the total that it gave"
   circular            | "the pages go round in a circle"
+  unlinked            | "a page doesn't say whether another follows"
 }
