@@ -1,4 +1,4 @@
-// Estimates how far Beacon's clock is ahead of Arrow's in one half.
+// Estimates how far Beacon's clock is ahead of Arrow's in each half.
 //
 // Any two landmarks of the same kind and side might be the same moment, and so each such pair votes
 // for an offset. The true pairs' votes bunch together, and the rest are scattered.
@@ -6,6 +6,24 @@ import ./events { Event, Half }
 
 // `landmarks` is how many agree on the offset.
 pub data Estimate { offset_ms: Int, landmarks: Int }
+
+// A half is missing if it has no estimate.
+pub data Clocks { by_half: Map<Half, Estimate> }
+
+pub fn compare(arrow: [Event], beacon: [Event]) -> Clocks {
+  var by_half = Map<Half, Estimate>()
+  for half in Half.all {
+    if estimate(arrow, beacon, half) is some(found) { by_half[half] = found }
+  }
+
+  Clocks { by_half }
+}
+
+// When one of Beacon's events happened by Arrow's clock. In a half with no estimate, Beacon's own
+// reading is all that's known.
+pub fn Clocks.adjusted_time(self, beacon: Event) -> Int {
+  if @by_half.get(beacon.half) is some(found) { beacon.time - found.offset_ms } else { beacon.time }
+}
 
 // Each provider may be a second early or late, so true votes are spread over about four.
 const bunch_width_ms = 4000
@@ -18,7 +36,7 @@ data Bunch { start: Size, end: Size, landmarks: Int }
 
 // Returns none unless the landmarks clearly favour one offset, since a guess would pair events that
 // have nothing to do with each other.
-pub fn estimate(arrow: [Event], beacon: [Event], half: Half) -> Estimate? {
+fn estimate(arrow: [Event], beacon: [Event], half: Half) -> Estimate? {
   (ours, theirs) = (landmarks(arrow, half), landmarks(beacon, half))
   votes = sorted_votes(ours, theirs)
   bunches = bunches_of(votes)

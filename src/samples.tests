@@ -1,5 +1,7 @@
-// Events for the other modules' tests.
+// Sample values for the other modules' tests.
+import ./clocks { Clocks, Estimate }
 import ./events { Event, Half, Kind }
+import ./pairing { Timing }
 import ./pitch { Spot }
 import ./players { Member, Side }
 
@@ -28,4 +30,11 @@ pub fn event_at(
     spot: x.map(metres => Spot { x: metres * 10, y: 340 }),
     outcome: none,
   }
+}
+
+// A tolerance of three seconds, with Beacon this far ahead in the two ordinary halves.
+pub fn timing(ahead_seconds: Int = 0) -> Timing {
+  estimate = Estimate { offset_ms: ahead_seconds * 1000, landmarks: 1 }
+  by_half = Map.of_pairs([(Half.first, estimate), (Half.second, estimate)])
+  Timing { clocks: Clocks { by_half }, tolerance_ms: 3000 }
 }
