@@ -1,7 +1,7 @@
 // Weaves the two providers' events into one sequence.
 import ./chain { Pair }
 import ./clocks { Clocks }
-import ./events { Event, Provider }
+import ./events { Event }
 import ./pairing { Timing }
 
 // The source events that make up one combined event.
@@ -18,6 +18,13 @@ pub fn Sources.beacon(self) -> Event? {
   match self {
     :both(_, event) | :beacon_only(event) => event
     :arrow_only(_) => none
+  }
+}
+
+pub fn Sources.any(self, is_wanted: fn(Event) -> Bool) -> Bool {
+  match self {
+    :both(arrow, beacon) => is_wanted(arrow) or is_wanted(beacon)
+    :arrow_only(event) | :beacon_only(event) => is_wanted(event)
   }
 }
 
