@@ -1,6 +1,7 @@
 // Finds what the providers disagree about, and what an analyst should check first.
 import ./align { Sources }
 import ./events { Event }
+import ./players { Player }
 
 // `omission` means that no counterpart was found in the other feed.
 pub type Topic = omission | kind | team | player | position | outcome
@@ -23,7 +24,8 @@ pub spec fn disputes_goal(row: Sources) -> Bool {
 spec fn is_same_goal(arrow: Event, beacon: Event) -> Bool {
   has_same_scorer = match (arrow.player, beacon.player) {
     (none, none) => true
-    (some(:listed(a)), some(:listed(b))) => a.side == b.side and a.shirt == b.shirt
+    (some(:listed(a)), some(:listed(b))) =>
+      a.side == b.side and a.shirt == b.shirt and players.names_agree(a.name, b.name)
     else => false
   }
 
@@ -84,12 +86,19 @@ fn topics_of(row: Sources) -> List<Topic> {
   topics
 }
 
-// Leaving a player out isn't usually a disagreement, but a scorer shouldn't rest on one provider's
-// word.
 fn players_differ(arrow: Event, beacon: Event) -> Bool {
-  match (arrow.player, beacon.player) {
+  if arrow.is_goal() or beacon.is_goal() { return scorers_differ(arrow.player, beacon.player) }
+
+  arrow.player is some(ours) and beacon.player is some(theirs) and not ours.is_same(theirs)
+}
+
+// A scorer shouldn't rest on one provider's word, or on a shirt that the team sheets give to
+// different people.
+fn scorers_differ(arrow: Player?, beacon: Player?) -> Bool {
+  match (arrow, beacon) {
     (none, none) => false
-    (some(ours), some(theirs)) => not ours.is_same(theirs)
-    else => arrow.is_goal() or beacon.is_goal()
+    (some(:listed(ours)), some(:listed(theirs))) =>
+      not (ours.has_shirt_of(theirs) and players.names_agree(ours.name, theirs.name))
+    else => true
   }
 }

@@ -1,4 +1,5 @@
 import ./events { Kind }
+import ./players { Member }
 import ./samples { event_at }
 
 test "each field that differs is named" {
@@ -22,6 +23,12 @@ test "a goal is disputed unless both name the same scorer" {
     [:both(goal, each(event_at(10, :goal), event_at(10, :goal, shirt: 7), stranger))],
     :goal,
   ) == [Disagreement { at: 0, priority: :goal, topics: [:player] }]
+}
+
+test "a scorer is disputed if the team sheets give that shirt to different people" {
+  goal = event_at(10, :goal, shirt: 9)
+  other = Event { ..goal, player: :listed(Member { side: :home, shirt: 9, name: "Joe Hale" }) }
+  expect topics_of(:both(goal, other)) == [:player]
 }
 
 test "goals come first, and can't be filtered out" {

@@ -1,12 +1,14 @@
 // What downloading a match gives, from either provider.
 import time
-import ./events { Event }
+import ./events { Event, Half }
 import ./players { TeamSheet }
 
 pub data Fixture { date: time.Date, home: Text, away: Text }
 
 // One provider's account of a match: corrected, translated, and in that provider's order.
 pub data Account { fixture: Fixture, sheet: TeamSheet, events: List<Event> }
+
+pub fn Account.covers(self, half: Half) -> Bool { @events.any(event => event.half == half) }
 
 // The ways that pages can fail to add up to a whole list.
 pub table PagingFault | description: LogLine {

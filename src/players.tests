@@ -19,3 +19,13 @@ test "a sheet that repeats an identifier or a shirt is refused" {
   expect TeamSheet([entry("1", :home, 9), entry("1", :away, 4)]) fails ListedTwice { id: "1" }
   expect TeamSheet([entry("1", :home, 9), entry("2", :home, 9)]) fails ListedTwice { id: "2" }
 }
+
+test names_agree {
+  "Sam Reed", "S. REED"      => true
+  "Sam Reed", "Reed, S."     => true
+  "José Muñoz", "J. Munoz"   => true
+  "Kim Min-su", "Min-Su Kim" => true
+  "Sam Reed", "Sam Hale"     => false
+  "Reed, S.", "Hale, S."     => false
+  "Sam Reed", ""             => false
+}

@@ -1,9 +1,11 @@
 // Sample values for the other modules' tests.
+import time
 import ./clocks { Clocks, Estimate }
 import ./events { Event, Half, Kind }
+import ./feed { Account, Fixture }
 import ./pairing { Timing }
 import ./pitch { Spot }
-import ./players { Member, Side }
+import ./players { Member, Side, TeamSheet }
 
 pub fn event_at(
   seconds: Int,
@@ -37,4 +39,13 @@ pub fn timing(ahead_seconds: Int = 0) -> Timing {
   estimate = Estimate { offset_ms: ahead_seconds * 1000, landmarks: 1 }
   by_half = Map.of_pairs([(Half.first, estimate), (Half.second, estimate)])
   Timing { clocks: Clocks { by_half }, tolerance_ms: 3000 }
+}
+
+pub fn account_of(reported: [Event]) -> Account {
+  date = time.Date.of(2027, 1, 2) else panic("that's a date")
+  Account {
+    fixture: Fixture { date, home: "Ashby", away: "Bexley" },
+    sheet: TeamSheet([]),
+    events: reported,
+  }
 }
