@@ -2,10 +2,13 @@
 //
 // Any two landmarks of the same kind and side might be the same moment, and so each such pair votes
 // for an offset. The true pairs' votes bunch together, and the rest are scattered.
-import ./events { Event, Half }
+import ./events { Event, Half, day_ms }
+
+// The difference between two readings.
+pub type OffsetMs = Int where -2 * day_ms <= it <= 2 * day_ms
 
 // `landmarks` is how many agree on the offset.
-pub data Estimate { offset_ms: Int, landmarks: Int }
+pub data Estimate { offset_ms: OffsetMs, landmarks: Int }
 
 // A half is missing if it has no estimate.
 pub data Clocks { by_half: Map<Half, Estimate> }

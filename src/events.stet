@@ -47,7 +47,7 @@ pub table Kind | family: Family? | is_landmark: Bool {
 
 pub type Outcome = succeeded | failed
 
-const day_ms = 24 * 60 * 60 * 1000
+pub const day_ms = 24 * 60 * 60 * 1000
 
 // What a provider's own clock for a half says, in milliseconds. It may start before the kick-off
 // or after it, but a reading of more than a day is in some other unit.
