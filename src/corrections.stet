@@ -4,7 +4,7 @@ import ./events { Event }
 // An event that can't be translated only matters if no later correction mends or withdraws it.
 pub type Content = stands(Event) | withdrawn | unreadable(Flaw)
 
-pub table Flaw | description: Str {
+pub table Flaw | description: LogLine {
   half         | "a period that isn't 1 to 5"
   time         | "an impossible time"
   position     | "an impossible position"
