@@ -10,7 +10,7 @@ The token goes in `Authorization: Bearer`.
 | Path | Answer |
 |-|-|
 | `/matches/ID` | `{date, home, away}`, where a team is `{name, players: [{id, shirt, name}]}` |
-| `/matches/ID/events?page=N` | `{page, total, items}`. Pages count from 1, and `total` counts the items of all pages |
+| `/matches/ID/events?page=N` | `{page, total, items}`. Pages count from 1, and `total` counts the different items of all pages |
 | `/matches/ID/corrections?page=N` | The same, with items `{action: "upsert", revision, event}` or `{action: "delete", revision, id}` |
 
 An event is `{id, seq, period, minute, second, type_id, is_home, player_id?, x?, y?, success?, own_goal?}`.
