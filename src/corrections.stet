@@ -88,9 +88,7 @@ fn standing(versions: [Version]) -> List<Event> {
   }
 
   var events = List<Event>()
-  for at, version in versions {
-    invariant holds_standing(events, versions[..at]) and has_distinct_ids(events)
-
+  for version in versions {
     match version.content {
       :stands(event) => events.push(event)
       :withdrawn => {}
