@@ -48,7 +48,7 @@ These hold for every timeline that's built from two translated feeds (src/timeli
 - A goal is on the list to check, whatever the options, if it's unpaired, or if its two versions
   differ in kind, team or scorer, or by more than 10 m. Comparing the scorers' names is only tested.
 - A field is credited only to providers that reported that value. For a player, that means the side and
-  the shirt.
+  the shirt, and for Beacon's time, its reading after the offset.
 
 If a feed is accepted, an event survives exactly when its latest version stands, and survives once
 (src/corrections.stet). The report isn't printed unless both downloads succeeded (src/main.stet).

@@ -31,9 +31,13 @@ spec fn Fields.quotes(self, provider: Credit, event: Event?, time_ms: Int?) -> B
       event?.outcome == outcome.value
     })
     and if @player is some(player) and names.has(player.source) {
-      event?.player is some(reported)
-        and (reported == player.value or reported.is_same(player.value))
+      event?.player is some(reported) and is_one_player(reported, player.value)
     }
+}
+
+spec fn is_one_player(first: Player, second: Player) -> Bool {
+  first == second
+    or (first is :listed(a) and second is :listed(b) and a.side == b.side and a.shirt == b.shirt)
 }
 
 pub spec fn Fields.credits_truly(self, row: Sources, clocks: Clocks) -> Bool {
